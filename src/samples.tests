@@ -1,0 +1,11 @@
+// What several modules' tests start from.
+import json
+import ./mystery { Mystery }
+
+pub const marrow_json: [u8] = embed "../example/mystery.json"
+
+pub fn marrow() -> Mystery {
+  json.decode_strict<Mystery>(marrow_json) catch _ { panic("the example is valid") }
+}
+
+pub fn ids(words: Str) -> Set<Text> { Set.of(words.words().map(word => "{word}")) }
