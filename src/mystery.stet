@@ -5,13 +5,13 @@ pub type Words = Text where not it.is_blank(), "can't be blank"
 pub type Stage = Int where it >= 1, "must be at least 1"
 
 // `description` goes in an invitation, and `secret` only in a packet.
-pub data Role { id: Words, name: Words, essential: Bool = false, description: Words, secret: Words }
+pub data Role { id: Text, name: Words, essential: Bool = false, description: Words, secret: Words }
 
 // `known_by` lists the roles that could plausibly know the clue, with the first choice first.
-pub data Clue { id: Words, stage: Stage, text: Words, known_by: List<Text> }
+pub data Clue { id: Text, stage: Stage, text: Words, known_by: List<Text> }
 
 // Each list in `from` is one way to make the deduction, from clues and earlier deductions.
-pub data Deduction { id: Words, text: Words, from: List<List<Text>> }
+pub data Deduction { id: Text, text: Words, from: List<List<Text>> }
 
 pub data Mystery {
   title: Words,
