@@ -58,13 +58,13 @@ fn search(
   take pinned: Set<Text>,
 ) -> List<Card>? {
   live = cards.filter(card => not card.seats.is_empty())
-  if not mystery.is_solved_by(held.union(Set.of(live.map(card => card.clue)))) { return none }
+  if not mystery.is_solved_by(Set.of(live.map(card => card.clue)).union(held)) { return none }
   suspects = giveaway(mystery, seats, live, pinned) else return live
 
   for at in suspects {
     var fewer = copy live
     _ = fewer[at].seats.remove(0)
-    if search(mystery, seats, held, fewer, pinned) is some(found) { return found }
+    if search(mystery, seats, held, fewer, copy pinned) is some(found) { return found }
     pinned.add(live[at].clue)  // Every deal that moves this clue has now been ruled out.
   }
 

@@ -25,6 +25,10 @@ pub data Mystery {
 
 pub Mystery is Json
 
+pub fn Mystery.role(self, id: Str) -> read Role {
+  @roles.first_where(role => role.id == id) else panic("a role's id was checked when it was read")
+}
+
 // Whether a fact is one of the clues, or can be deduced from them.
 pub spec fn follows(deductions: [Deduction], clues: Set<Text>, fact: Text) -> Bool {
   last = deductions.last() else return clues.has(fact)
