@@ -2,6 +2,7 @@
 import io
 import json { Json }
 import ./mystery { Mystery }
+import ./party { Party }
 import ./wording
 
 // Something that the host has to mend, in words for them.
@@ -11,6 +12,12 @@ pub fn read_mystery() -> Mystery {
   mystery = read_json<Mystery>("mystery.json")
   refuse_any("mystery.json", mystery.mistakes())
   mystery
+}
+
+pub fn read_party(mystery: Mystery) -> Party {
+  party = read_json<Party>("party.json")
+  refuse_any("party.json", party.mistakes(mystery))
+  party
 }
 
 fn read_json<T: Json + Owned>(file: Path) -> T {

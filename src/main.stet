@@ -19,8 +19,16 @@ table Exit  | code: u8 {
 }
 
 fn check() -> Exit {
-  result = rehearsal.rehearse(folder.read_mystery())
+  mystery = folder.read_mystery()
+  result = rehearsal.rehearse(mystery)
   io.write_stdout(result.report)
+
+  // A mystery can be checked before there's a party.
+  if io.exists("party.json") {
+    party = folder.read_party(mystery)
+    io.write_stdout("{party.guests.size.with_noun("guest", "guests")} for {party.evening_text()}\n")
+  }
+
   if result.works_with_full_cast { :fine } else { :not_ready }
 }
 

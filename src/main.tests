@@ -1,11 +1,12 @@
 // These tests run the real main on a simulated machine.
 import server/scenarios { CommandResult, remove_file, run_command, write_file }
-import ./samples { marrow_json }
+import ./samples { family_json, marrow_json }
 
 with scenarios
 
 fn with_night(scene: fn()) {
-  scenarios.run(main, autostart: false, files: [("mystery.json", marrow_json)], scene)
+  files: [(Str, [u8])] = [("mystery.json", marrow_json), ("party.json", family_json)]
+  scenarios.run(main, autostart: false, files: files, scene)
 }
 
 fn refusal(message: Str) -> CommandResult {
@@ -26,5 +27,18 @@ test "check rehearses the mystery, or says what's wrong with it" {
 
     remove_file("mystery.json")
     expect run_command("check") == refusal(`"mystery.json": no such file or folder`)
+  })
+}
+
+test "check reads the party too, if there is one" {
+  with_night(() => {
+    expect run_command("check").stdout.ends_with("7 guests for Saturday 31 October 2037 at 19:00\n")
+
+    write_file("party.json", family_json.replace("ann@example.com", "ann"))
+    checked = run_command("check")
+    expect checked.exit_code == 2 and checked.stderr.contains("isn't an email address")
+
+    remove_file("party.json")
+    expect run_command("check").exit_code == 0
   })
 }
