@@ -1,0 +1,123 @@
+// Everything that has happened so far, and what a reply or a delivery does to it. Nothing here
+// sends mail. A letter is added to the game, and is only sent once that has been saved.
+import codec
+import json { Json }
+import sha256
+import ./guest { Guest, Place }
+import ./mystery { Mystery }
+import ./party { Party, Person }
+
+pub type Recipient = host | guest(Size)
+
+pub type Content = invitation(role: Text?) | offer(role: Text) | confirmation(Place) | note(Text)
+
+// A withdrawn letter was no longer wanted. It may still have arrived.
+pub type Delivery = waiting | delivered(Moment) | refused | withdrawn
+
+// A reply quotes `code`, which shows what it's answering.
+pub data Letter {
+  to: Recipient,
+  content: Content,
+  code: Text,
+  written_at: Moment,
+  delivery: Delivery = :waiting,
+}
+
+pub type Answer = yes | no | pass
+
+// `about` is the role that the guest was asked about, and `at` is when they answered.
+pub data Reply { guest: Size, answer: Answer, about: Text?, at: Moment }
+
+// `guests` is in the same order as the party's. `key` is a secret that letters' codes are made
+// from.
+pub data Game {
+  mystery: Mystery,
+  party: Party,
+  key: Text,
+  guests: List<Guest>,
+  letters: List<Letter> = [],
+}
+
+pub Game is Json
+
+pub fn Game.new(take mystery: Mystery, take party: Party, key: Str) -> Game {
+  guests = party.guests.map(person => Guest.new(person.name))
+  Game { mystery, party, key, guests }
+}
+
+pub fn Content.role(self) -> Text? {
+  match self {
+    :invitation(role) => role
+    :offer(role) | :confirmation(:plays(role)) => role
+    :confirmation(_) | :note(_) => none
+  }
+}
+
+pub fn Game.person(self, who: Recipient) -> read Person {
+  match who {
+    :host => @party.host
+    :guest(at) => @party.guests[at]
+  }
+}
+
+pub fn Game.player_of(self, role: Str) -> Size? { @guests.find_where(guest => guest.role == role) }
+
+pub fn Game.has_open_offers(self) -> Bool { @guests.any(guest => guest.offer is not none) }
+
+pub fn Game.write(edit self, to: Recipient, take content: Content, now: Moment) {
+  code = codec.hex(sha256.hmac_bytes(@key, "{@letters.size}")[..6])
+  @letters.push(Letter { to, content, code, written_at: now })
+}
+
+// Mail can arrive out of order, so a reply that's older than the guest's latest changes nothing.
+pub fn Game.hear(edit self, reply: Reply, now: Moment) {
+  edit guest = @guests[reply.guest]
+  if guest.heard_at is some(latest) and reply.at < latest {
+    note = "{guest.name}'s \"{reply.answer.name}\" was ignored, as they have answered since."
+    return @write(:host, :note(note), now)
+  }
+
+  guest.hear_from(reply.at)
+  match reply.answer {
+    :yes => guest.accept(reply.about)
+    :pass => guest.pass(reply.about)
+    :no => guest.leave()
+  }
+
+  @write(:guest(reply.guest), :confirmation(@guests[reply.guest].place()), now)
+  @withdraw_stale_letters()
+}
+
+pub fn Game.mark_delivered(edit self, letter: Size, now: Moment) {
+  if @letters[letter].delivery is :waiting { @letters[letter].delivery = :delivered(now) }
+}
+
+// A guest whose mail is refused can't be sent their secrets, so they count as having dropped out.
+pub fn Game.mark_refused(edit self, letter: Size, reason: Str, now: Moment) {
+  if @letters[letter].delivery is not :waiting { return }
+  @letters[letter].delivery = :refused
+  :guest(at) = @letters[letter].to else return
+  @guests[at].leave()
+  note = "Mail to {@guests[at].name} was refused ({reason}), so they count as not coming."
+  @write(:host, :note(note), now)
+  @withdraw_stale_letters()
+}
+
+pub fn Game.withdraw_stale_letters(edit self) {
+  for at in 0..@letters.size {
+    if @letters[at].delivery is :waiting and not @is_still_wanted(at) {
+      @letters[at].delivery = :withdrawn
+    }
+  }
+}
+
+fn Game.is_still_wanted(self, at: Size) -> Bool {
+  :guest(number) = @letters[at].to else return true
+  guest = @guests[number]
+  match @letters[at].content {
+    :invitation(_) => guest.attendance is :invited or guest.offer?.letter == at
+    :offer(_) => guest.offer?.letter == at
+    :confirmation(place) => place == guest.place()
+    :note(_) => true
+  }
+}

@@ -1,0 +1,5 @@
+// Does whatever has become due, given the replies so far and the time.
+import ./casting
+import ./game { Game }
+
+pub fn advance(edit game: Game, now: Moment) { casting.cast(edit game, now) }
