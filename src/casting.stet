@@ -2,6 +2,7 @@
 import ./game { Game }
 import ./guest { Guest, Offer }
 import ./mystery { Role }
+import ./packets
 
 pub fn cast(edit game: Game, now: Moment) {
   for at in 0..game.guests.size {
@@ -47,16 +48,28 @@ fn is_vacant(game: Game, role: Role) -> Bool {
 }
 
 // Guests without a role are asked first, starting with those who are coming. After them, a guest
-// may be asked to give up an optional role for an essential one.
+// may be asked to give up an optional role for an essential one, or for one that saves the case.
 fn candidate(game: Game, role: Role) -> Size? {
   guests = game.guests
   askable =
     List.filled_by(guests.size, at => Size(at)).filter(at => guests[at].can_be_offered(role.id))
   free = askable.filter(at => guests[at].role is none)
   if not free.is_empty() { return free.min_by(at => urgency(guests[at])) }
-  if not role.essential { return none }
 
-  askable.last_where(at => guests[at].role is some(own) and not game.mystery.role(own).essential)
+  movable = askable.filter(at => {
+    guests[at].role is some(own) and not game.mystery.role(own).essential
+  })
+
+  hoped = guests.map(guest => guest.hoped_role())
+  if not role.essential and packets.plan_for(game, hoped).works(game) { return none }
+
+  helpful = movable.last_where(at => {
+    var moved = copy hoped
+    moved[at] = role.id
+    packets.plan_for(game, moved).works(game)
+  })
+
+  if helpful is none and role.essential { movable.last() } else { helpful }
 }
 
 // A spectator comes first, since the role that they can be offered is their only way to play.

@@ -9,7 +9,15 @@ import ./party { Party, Person }
 
 pub type Recipient = host | guest(Size)
 
-pub type Content = invitation(role: Text?) | offer(role: Text) | confirmation(Place) | note(Text)
+// Every packet tells the role's secret, as well as these clues.
+pub data Packet { role: Text, clues: List<Text> }
+
+pub type Content =
+  | invitation(role: Text?)
+  | offer(role: Text)
+  | confirmation(Place)
+  | packet(Packet)
+  | note(Text)
 
 // A withdrawn letter was no longer wanted. It may still have arrived.
 pub type Delivery = waiting | delivered(Moment) | refused | withdrawn
@@ -49,6 +57,7 @@ pub fn Content.role(self) -> Text? {
   match self {
     :invitation(role) => role
     :offer(role) | :confirmation(:plays(role)) => role
+    :packet(packet) => packet.role
     :confirmation(_) | :note(_) => none
   }
 }
@@ -67,6 +76,13 @@ pub fn Game.has_open_offers(self) -> Bool { @guests.any(guest => guest.offer is 
 pub fn Game.write(edit self, to: Recipient, take content: Content, now: Moment) {
   code = codec.hex(sha256.hmac_bytes(@key, "{@letters.size}")[..6])
   @letters.push(Letter { to, content, code, written_at: now })
+}
+
+// The guest counts as knowing the packet from now on, whatever becomes of the letter.
+pub fn Game.write_packet(edit self, guest: Size, take packet: Packet, now: Moment) {
+  @guests[guest].learn(packet.clues)
+  if packet.role == @mystery.culprit { @guests[guest].see_culprit_packet(packet.role) }
+  @write(:guest(guest), :packet(packet), now)
 }
 
 // Mail can arrive out of order, so a reply that's older than the guest's latest changes nothing.
@@ -118,6 +134,7 @@ fn Game.is_still_wanted(self, at: Size) -> Bool {
     :invitation(_) => guest.attendance is :invited or guest.offer?.letter == at
     :offer(_) => guest.offer?.letter == at
     :confirmation(place) => place == guest.place()
+    :packet(packet) => guest.role == packet.role
     :note(_) => true
   }
 }

@@ -47,6 +47,9 @@ pub fn Guest.place(self) -> Place {
 
 pub fn Guest.is_playing(self) -> Bool { @place() is :plays(_) | :detective }
 
+// The role that they'll have if they accept what they've been offered.
+pub fn Guest.hoped_role(self) -> Text? { @offer?.role else @role }
+
 pub fn Guest.can_be_offered(self, role: Str) -> Bool {
   is_listening = @attendance != :away and not @is_silent and @offer is none
   is_listening and not @passed.has(role) and (@seen_culprit is none or @seen_culprit == role)

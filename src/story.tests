@@ -57,3 +57,13 @@ pub fn Story.roles(self) -> Text {
     })
     .join(" ")
 }
+
+// For example, "cook(card-game) lady()".
+pub fn Story.packets_for(self, name: Str) -> Text {
+  @mail_for(name)
+    .filter_map(content => {
+      :packet(packet) = content else return none
+      "{packet.role}({packet.clues.join(" ")})"
+    })
+    .join(" ")
+}
