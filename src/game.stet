@@ -12,11 +12,17 @@ pub type Recipient = host | guest(Size)
 // Every packet tells the role's secret, as well as these clues.
 pub data Packet { role: Text, clues: List<Text> }
 
+// A player with no role is a detective. `clues` are those that were delivered to them.
+pub data Player { name: Text, role: Text?, clues: List<Text> }
+
+pub type Verdict = waiting | ready(List<Player>) | stuck(reasons: List<Text>)
+
 pub type Content =
   | invitation(role: Text?)
   | offer(role: Text)
   | confirmation(Place)
   | packet(Packet)
+  | report(Verdict)
   | note(Text)
 
 // A withdrawn letter was no longer wanted. It may still have arrived.
@@ -58,7 +64,7 @@ pub fn Content.role(self) -> Text? {
     :invitation(role) => role
     :offer(role) | :confirmation(:plays(role)) => role
     :packet(packet) => packet.role
-    :confirmation(_) | :note(_) => none
+    :confirmation(_) | :report(_) | :note(_) => none
   }
 }
 
@@ -72,6 +78,29 @@ pub fn Game.person(self, who: Recipient) -> read Person {
 pub fn Game.player_of(self, role: Str) -> Size? { @guests.find_where(guest => guest.role == role) }
 
 pub fn Game.has_open_offers(self) -> Bool { @guests.any(guest => guest.offer is not none) }
+
+pub fn Game.delivered_packets(self, guest: Size) -> List<Packet> {
+  @packets_where(guest, delivery => delivery is :delivered(_))
+}
+
+pub fn Game.waiting_packets(self, guest: Size) -> List<Packet> {
+  @packets_where(guest, delivery => delivery is :waiting)
+}
+
+fn Game.packets_where(self, guest: Size, is_wanted: fn(Delivery) -> Bool) -> List<Packet> {
+  @letters.filter_map(letter => {
+    :packet(packet) = letter.content else return none
+    if letter.to == :guest(guest) and is_wanted(letter.delivery) { packet } else { none }
+  })
+}
+
+pub fn Game.last_report(self) -> Verdict {
+  for letter in reverse @letters {
+    if letter.content is :report(verdict) { return verdict }
+  }
+
+  :waiting
+}
 
 pub fn Game.write(edit self, to: Recipient, take content: Content, now: Moment) {
   code = codec.hex(sha256.hmac_bytes(@key, "{@letters.size}")[..6])
@@ -119,6 +148,12 @@ pub fn Game.mark_refused(edit self, letter: Size, reason: Str, now: Moment) {
   @withdraw_stale_letters()
 }
 
+pub fn Game.stop_writing_to_guests(edit self) {
+  for edit letter in @letters {
+    if letter.to is :guest(_) and letter.delivery is :waiting { letter.delivery = :withdrawn }
+  }
+}
+
 pub fn Game.withdraw_stale_letters(edit self) {
   for at in 0..@letters.size {
     if @letters[at].delivery is :waiting and not @is_still_wanted(at) {
@@ -128,13 +163,17 @@ pub fn Game.withdraw_stale_letters(edit self) {
 }
 
 fn Game.is_still_wanted(self, at: Size) -> Bool {
-  :guest(number) = @letters[at].to else return true
+  :guest(number) = @letters[at].to else {
+    is_report = @letters[at].content is :report(_)
+    return not (is_report and @letters[at + 1..].any(later => later.content is :report(_)))
+  }
+
   guest = @guests[number]
   match @letters[at].content {
     :invitation(_) => guest.attendance is :invited or guest.offer?.letter == at
     :offer(_) => guest.offer?.letter == at
     :confirmation(place) => place == guest.place()
     :packet(packet) => guest.role == packet.role
-    :note(_) => true
+    :report(_) | :note(_) => true
   }
 }

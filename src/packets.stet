@@ -42,10 +42,7 @@ pub fn Plan.works(self, game: Game) -> Bool {
 
 // The packets that a guest has, or that are on their way.
 fn live_packets(game: Game, guest: Size) -> List<Packet> {
-  game.letters.filter_map(letter => {
-    is_live = letter.to == :guest(guest) and letter.delivery is :waiting | :delivered(_)
-    if is_live and letter.content is :packet(packet) { packet } else { none }
-  })
+  game.delivered_packets(guest) + game.waiting_packets(guest)
 }
 
 // A secret can't be taken back, so none is sent while there's no plan that works.

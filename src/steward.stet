@@ -2,8 +2,19 @@
 import ./casting
 import ./game { Game }
 import ./packets
+import ./verdict
 
 pub fn advance(edit game: Game, now: Moment) {
-  casting.cast(edit game, now)
-  packets.release(edit game, now)
+  if now < game.party.starts_at() {
+    casting.cast(edit game, now)
+    packets.release(edit game, now)
+  } else {
+    game.stop_writing_to_guests()
+  }
+
+  current = verdict.judge(game, now)
+  if current != game.last_report() {
+    game.write(:host, :report(current), now)
+    game.withdraw_stale_letters()
+  }
 }
