@@ -29,6 +29,10 @@ pub fn Mystery.role(self, id: Str) -> read Role {
   @roles.first_where(role => role.id == id) else panic("a role's id was checked when it was read")
 }
 
+pub fn Mystery.clue(self, id: Str) -> read Clue {
+  @clues.first_where(clue => clue.id == id) else panic("a clue that was dealt is in the mystery")
+}
+
 // Whether a fact is one of the clues, or can be deduced from them.
 pub spec fn follows(deductions: [Deduction], clues: Set<Text>, fact: Text) -> Bool {
   last = deductions.last() else return clues.has(fact)
