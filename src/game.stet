@@ -52,7 +52,7 @@ pub data Game {
   letters: List<Letter> = [],
 }
 
-pub Game is Json
+pub Game is Json { is_saved = true }
 
 pub fn Game.new(take mystery: Mystery, take party: Party, key: Str) -> Game {
   guests = party.guests.map(person => Guest.new(person.name))

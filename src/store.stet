@@ -1,0 +1,59 @@
+// Keeps the game in saved/game.json. Tasks and commands share it only through this module.
+import io
+import json
+import ./folder { Mistake }
+import ./game { Game }
+import ./rules
+
+// Takes the lock too, so that nobody acts on a save that isn't durable yet.
+pub fn current() -> Game {
+  if not io.exists("saved") { fail not_started() }
+  _lock = io.lock("saved/")
+  load() else fail not_started()
+}
+
+// Applies a change at the present time, and returns the game once that is saved.
+pub fn change<E>(apply: fn(edit Game, Moment) fails E) -> Game {
+  if not io.exists("saved") { fail not_started() }
+  _lock = io.lock("saved/")
+  before = load() else fail not_started()
+  now = Clock.now()
+  var after = copy before
+  apply(edit after, now)
+  if after != before { check_and_save(before, after, now) }
+  after
+}
+
+// Keeps any other run out for as long as the result is held.
+pub fn reserve() -> io.Lock {
+  io.make_private_folders("saved")
+  io.lock("saved/run.lock", 0s) catch io.Error { reason: :busy, .. } {
+    fail Mistake { message: "it's already running in this folder" }
+  }
+}
+
+// Saves `fresh` if there's no game yet. An existing one is saved again, since a run that was killed
+// may have left it readable but not durable.
+pub fn begin(fresh: Game) {
+  _lock = io.lock("saved/")
+  before = load() else fresh
+  check_and_save(before, before, Clock.now())
+}
+
+fn check_and_save(before: Game, after: Game, now: Moment) {
+  if not rules.are_kept(before, after, now) { panic("a change would break the rules of the game") }
+  save(after)
+}
+
+fn save(game: Game) { io.save("saved/game.json", json.encode(game)) }
+
+fn load() -> Game? {
+  saved = io.read("saved/game.json") catch io.Error { reason: :missing, .. } { return none }
+  json.decode_saved<Game>(saved) catch e {
+    fail Mistake { message: "saved/game.json is damaged: {e}" }
+  }
+}
+
+fn not_started() -> Mistake {
+  Mistake { message: "nobody has been invited yet: start with `run`" }
+}
