@@ -5,4 +5,4 @@ limits src/main.stet
   may run nothing
   may read mystery.json, party.json
   may connect to $LOCAL_SMTP, $SMTP
-  may edit saved
+  may edit progress

@@ -101,8 +101,8 @@ test "if nobody answers, the host is told what can't be deduced" {
 test "a damaged save is never replaced" {
   with_night(() => {
     _ = run_command("run --once")
-    write_file("saved/game.json", "[")
+    write_file("progress/game.json", "[")
     result = run_command("run --once")
-    expect result.exit_code == 2 and result.stderr.contains("saved/game.json is damaged")
+    expect result.exit_code == 2 and result.stderr.contains("progress/game.json is damaged")
   })
 }

@@ -1,4 +1,4 @@
-// Keeps the game in saved/game.json. Tasks and commands share it only through this module.
+// Keeps the game in progress/game.json. Tasks and commands share it only through this module.
 import io
 import json
 import ./folder { Mistake }
@@ -7,15 +7,15 @@ import ./rules
 
 // Takes the lock too, so that nobody acts on a save that isn't durable yet.
 pub fn current() -> Game {
-  if not io.exists("saved") { fail not_started() }
-  _lock = io.lock("saved/")
+  if not io.exists("progress") { fail not_started() }
+  _lock = io.lock("progress/")
   load() else fail not_started()
 }
 
 // Applies a change at the present time, and returns the game once that is saved.
 pub fn change<E>(apply: fn(edit Game, Moment) fails E) -> Game {
-  if not io.exists("saved") { fail not_started() }
-  _lock = io.lock("saved/")
+  if not io.exists("progress") { fail not_started() }
+  _lock = io.lock("progress/")
   before = load() else fail not_started()
   now = Clock.now()
   var after = copy before
@@ -26,8 +26,8 @@ pub fn change<E>(apply: fn(edit Game, Moment) fails E) -> Game {
 
 // Keeps any other run out for as long as the result is held.
 pub fn reserve() -> io.Lock {
-  io.make_private_folders("saved")
-  io.lock("saved/run.lock", 0s) catch io.Error { reason: :busy, .. } {
+  io.make_private_folders("progress")
+  io.lock("progress/run.lock", 0s) catch io.Error { reason: :busy, .. } {
     fail Mistake { message: "it's already running in this folder" }
   }
 }
@@ -35,7 +35,7 @@ pub fn reserve() -> io.Lock {
 // Saves `fresh` if there's no game yet. An existing one is saved again, since a run that was killed
 // may have left it readable but not durable.
 pub fn begin(fresh: Game) {
-  _lock = io.lock("saved/")
+  _lock = io.lock("progress/")
   before = load() else fresh
   check_and_save(before, before, Clock.now())
 }
@@ -45,12 +45,12 @@ fn check_and_save(before: Game, after: Game, now: Moment) {
   save(after)
 }
 
-fn save(game: Game) { io.save("saved/game.json", json.encode(game)) }
+fn save(game: Game) { io.save("progress/game.json", json.encode(game)) }
 
 fn load() -> Game? {
-  saved = io.read("saved/game.json") catch io.Error { reason: :missing, .. } { return none }
+  saved = io.read("progress/game.json") catch io.Error { reason: :missing, .. } { return none }
   json.decode_saved<Game>(saved) catch e {
-    fail Mistake { message: "saved/game.json is damaged: {e}" }
+    fail Mistake { message: "progress/game.json is damaged: {e}" }
   }
 }
 
