@@ -50,6 +50,7 @@ pub data Game {
   key: Text,
   guests: List<Guest>,
   letters: List<Letter> = [],
+  mail_read: Set<Text> = Set(),  // a hash of each message that has been taken in
 }
 
 pub Game is Json { is_saved = true }

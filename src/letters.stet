@@ -10,7 +10,7 @@ pub fn draft(game: Game, letter: Letter, now: Moment) -> Draft {
   (topic, text) = match letter.content {
     :invitation(role) => ("you're invited", invitation(game, role, now))
     :offer(role) => ("a role has opened up", offer(game, role, now))
-    :confirmation(place) => ("thanks for your reply", confirmation(game, place))
+    :confirmation(place) => (confirmation_topic(game, place), confirmation(game, place))
     :packet(secrets) => ("for your eyes only", packet(game, secrets))
     :report(verdict) => (guide.headline(verdict), guide.report(game, verdict))
     :note(note) => ("a note for the host", "{note}\n")
@@ -57,9 +57,18 @@ fn offer(game: Game, id: Str, now: Moment) -> Text {
     """
 }
 
+fn confirmation_topic(game: Game, place: Place) -> Text {
+  match place {
+    :plays(role) => "you're playing {game.mystery.role(role).name}"
+    :detective => "you're coming as a detective"
+    :spectator => "you're coming to watch"
+    :absent => "sorry you can't come"
+  }
+}
+
 fn confirmation(game: Game, place: Place) -> Text {
   news = match place {
-    :plays(role) => "You're playing {game.mystery.role(role).name}. Watch for your secret packets."
+    :plays(role) => "{game.mystery.role(role).name} is yours. Watch for your secret packets."
     :detective => "You're coming as a detective, with no role unless you accept a new offer."
     :spectator => "You know who did it, so you can only watch. Not a word to anyone!"
     :absent => return "You'll be missed! Keep any secrets to yourself. Reply YES if plans change.\n"

@@ -1,7 +1,7 @@
 // These tests run the real main on a simulated machine.
 import server/scenarios {
   Checkpoint, CommandResult, OutgoingCall, checkpoint, mail_relay_address, remove_file, run_command,
-  set_peer, start_command, wait, write_file,
+  power_loss, set_peer, start_command, wait, write_file,
 }
 import ./samples { family_json, marrow_json }
 
@@ -24,6 +24,22 @@ fn with_night(scene: fn()) {
 
 fn mail(since: Checkpoint, name: Str) -> List<OutgoingCall> {
   since.outgoing_calls("MAIL {name}@example.com")
+}
+
+// Each of these guests replies to the latest letter that they were sent.
+fn write_back(since: Checkpoint, names: Str, answer: Str) {
+  for name in names.words() {
+    letters = mail(since, name)
+    subject = letters.last()?.header("subject") else panic("{name} has had no mail")
+    write_file(
+      "inbox/new/{name}-{letters.size}",
+      "From: {name}@example.com\nSubject: Re: {subject}\n\n{answer}\n",
+    )
+  }
+}
+
+fn was_told(since: Checkpoint, name: Str, text: Str) -> Bool {
+  mail(since, name).any(letter => letter.body.contains(text))
 }
 
 fn refusal(message: Str) -> CommandResult {
@@ -104,5 +120,80 @@ test "a damaged save is never replaced" {
     write_file("progress/game.json", "[")
     result = run_command("run --once")
     expect result.exit_code == 2 and result.stderr.contains("progress/game.json is damaged")
+  })
+}
+
+test "a whole night, in which the culprit drops out and comes back" {
+  with_night(() => {
+    since = checkpoint()
+    process = start_command("run")
+    wait(1m)
+    write_back(since, "ann ben cleo dev eve finn gus", "Yes please")
+    wait(1m)
+    expect was_told(since, "ben", "You are the culprit")
+    expect not was_told(since, "ann", "greenhouse key")
+
+    write_back(since, "ben finn", "No, sorry")
+    wait(1m)
+    write_back(since, "gus ben", "YES")
+    wait(1h)
+    expect was_told(since, "gus", "You are the culprit") and was_told(since, "ben", "only watch")
+    expect was_told(since, "ann", "greenhouse key") and was_told(since, "ann", "bed was empty")
+    expect mail(since, "rose") is [report] and report.body.contains("Gus as Reverend Plum")
+
+    expect process.wait_for_exit(2h) == 0
+    expect process.stdout().contains("The culprit is Reverend Plum, played by Gus.")
+  })
+}
+
+test "replies that came while it wasn't running count, and only once" {
+  with_night(() => {
+    since = checkpoint()
+    _ = run_command("run --once")
+    write_back(since, "ann ben cleo dev", "yes")
+    write_file("inbox/tmp/half-written", "From: eve@example.com\n\nno")
+    wait(125m)  // After the last call, the silent guests aren't waited for.
+    expect run_command("run --once").exit_code == 0
+
+    later = checkpoint()
+    expect run_command("run --once").exit_code == 0
+    expect later.outgoing_calls("MAIL").is_empty() and mail(since, "rose").size == 1
+  })
+}
+
+test "whatever fails, a guest who may have had the culprit's packet gets no other role" {
+  set_time_limit(120s)
+  with_night(() => {
+    since = checkpoint()
+    _ = run_command("run --once")
+    write_back(since, "ben", "yes")
+    _ = simulate(() => run_command("run --once"))
+    power_loss()
+
+    // With the other roles free, Ben would be offered one if the packet had been forgotten.
+    write_back(since, "ann cleo gus", "no")
+    write_back(since, "ben", "pass")
+    had_packet = was_told(since, "ben", "You are the culprit")
+    expect run_command("run --once").exit_code == 1
+    if had_packet {
+      expect not was_told(since, "ben", "Will you play Lady Pomfret")
+    }
+  })
+}
+
+test "whatever fails, a second run finishes the job, and a second copy has the same id" {
+  set_time_limit(120s)
+  with_night(() => {
+    since = checkpoint()
+    _ = run_command("run --once")
+    write_back(since, "ann ben cleo dev", "yes")
+    wait(125m)  // After the last call, the silent guests aren't waited for.
+    _ = simulate(() => run_command("run --once"))
+    expect run_command("run --once").exit_code == 0
+    expect was_told(since, "rose", "Ben as Reverend Plum")
+    for name in ["ann", "ben", "cleo", "dev"] {
+      packets = mail(since, name).filter(letter => letter.body.contains("Your secret"))
+      expect Set.of(packets.map(letter => letter.header("message-id"))).size == 1
+    }
   })
 }

@@ -5,6 +5,7 @@ import io
 import tasks
 import server/mail { Relay }
 import ./game { Game, Recipient }
+import ./inbox
 import ./post { Round }
 import ./steward
 import ./store
@@ -26,7 +27,7 @@ pub fn catch_up(relay: Relay) -> Game {
 
 // Returns when the evening begins.
 pub fn run_until_evening(relay: Relay) {
-  recipients = everyone(store.current())
+  recipients = everyone(look())
   _ = tasks.all(
     () => {
       keep_watch()
@@ -38,7 +39,14 @@ pub fn run_until_evening(relay: Relay) {
   )
 }
 
-fn look() -> Game { store.change((game, now) => steward.advance(edit game, now)) }
+// Replies come first, so that no offer lapses and no packet leaves in spite of one that has
+// arrived.
+fn update(edit game: Game, now: Moment) {
+  inbox.read_into(edit game, now)
+  steward.advance(edit game, now)
+}
+
+fn look() -> Game { store.change(update) }
 
 fn keep_watch() {
   var is_over = false

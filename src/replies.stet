@@ -50,8 +50,9 @@ fn as_reply(game: Game, message: mime.Part, line: Str, sent: Moment) -> Reply? {
 
   subject = message.headers.get_text("subject") else ""
   parent = message.headers.get_text("in-reply-to") else ""
-  letter = try (game.letters.last_where(each => subject.contains(each.code))
-    else game.letters.last_where(each => parent.contains(each.code)))
+  found = game.letters.find_where(each => subject.contains(each.code))
+    else game.letters.find_where(each => parent.contains(each.code))
+  letter = game.letters[try found]
   :guest(guest) = letter.to else return none
   if not party.is_same_address(sender_of(message), game.person(letter.to).email) { return none }
 
