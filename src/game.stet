@@ -134,6 +134,13 @@ pub fn Game.hear(edit self, reply: Reply, now: Moment) {
   @withdraw_stale_letters()
 }
 
+// For a guest who saw someone else's copy. They lose any role but the culprit's.
+pub fn Game.mark_peeked(edit self, guest: Size, now: Moment) {
+  @guests[guest].see_culprit_packet(@mystery.culprit)
+  if @guests[guest].place() is :spectator { @write(:guest(guest), :confirmation(:spectator), now) }
+  @withdraw_stale_letters()
+}
+
 pub fn Game.mark_delivered(edit self, letter: Size, now: Moment) {
   if @letters[letter].delivery is :waiting { @letters[letter].delivery = :delivered(now) }
 }

@@ -1,7 +1,9 @@
 // These tests run the real main on a simulated machine.
+import tasks
 import server/scenarios {
-  Checkpoint, CommandResult, OutgoingCall, checkpoint, mail_relay_address, remove_file, run_command,
-  power_loss, set_peer, start_command, wait, write_file,
+  Checkpoint, CommandResult, OutgoingCall, check_all_or_nothing, check_concurrent, checkpoint,
+  mail_relay_address, remove_file, run_command, power_loss, set_peer, start_command, wait,
+  write_file,
 }
 import ./samples { family_json, marrow_json }
 
@@ -195,5 +197,87 @@ test "whatever fails, a second run finishes the job, and a second copy has the s
       packets = mail(since, name).filter(letter => letter.body.contains("Your secret"))
       expect Set.of(packets.map(letter => letter.header("message-id"))).size == 1
     }
+  })
+}
+
+test "the host can record answers, and see where everyone stands" {
+  with_night(() => {
+    expect run_command("status") == refusal("nobody has been invited yet: start with `run`")
+    _ = run_command("run --once")
+    expect run_command("reply ann yes") == CommandResult { stdout: "Ann plays Lady Pomfret.\n" }
+    expect run_command("reply Ben no").stdout == "Ben isn't coming.\n"
+    expect run_command("reply Dev pass").stdout == "Dev is coming as a detective.\n"
+    expect run_command("reply Zed no") == refusal("no guest is called Zed")
+    expect run_command("reply Ann maybe").exit_code == 2
+    _ = run_command("run --once")
+    expect run_command("status").stdout == """
+      The Vanishing of the Golden Marrow: not ready yet
+      Ann   plays Lady Pomfret                                      0 clues
+      Ben   isn't coming                                            0 clues
+      Cleo  hasn't answered, and is offered Old Trowel              0 clues
+      Dev   is coming as a detective, and is offered Reverend Plum  0 clues
+      Eve   hasn't answered, and is offered Bertie Pomfret          0 clues
+      Finn  hasn't answered, and is offered Constable Dibble        0 clues
+      Gus   hasn't answered, and is offered Mrs. Crumble            0 clues
+
+      """
+  })
+}
+
+test "the guide is withheld as soon as a drop-out is in the inbox" {
+  with_night(() => {
+    since = checkpoint()
+    _ = run_command("run --once")
+    write_back(since, "ann ben cleo dev eve finn", "yes")
+    wait(61m)
+    _ = run_command("run --once")
+    expect run_command("guide").exit_code == 0
+
+    write_back(since, "ben", "no")
+    result = run_command("guide")
+    expect result.exit_code == 1 and not result.stdout.contains("THE CAST")
+  })
+}
+
+test "a guest who peeked loses their role, and isn't offered it again" {
+  with_night(() => {
+    since = checkpoint()
+    _ = run_command("run --once")
+    write_back(since, "ann ben", "yes")
+    expect run_command("peeked Ann").stdout == "Ann can only watch.\n"
+    _ = run_command("run --once")
+    expect run_command("reply Ann yes").stdout == "Ann can only watch.\n"
+    expect was_told(since, "gus", "Will you play Lady Pomfret?")
+  })
+}
+
+test "answers that are recorded together, during a run, all count" {
+  with_night(() => {
+    since = checkpoint()
+    process = start_command("run")
+    wait(1m)
+    write_back(since, "eve finn", "yes")
+    _ = simulate(only: [], () => {
+      tasks.map(["Ann", "Ben", "Cleo", "Dev"], name => run_command("reply {name} yes"))
+    })
+
+    wait(1m)
+    expect run_command("status").stdout.count("plays") == 6
+    expect since.outgoing_calls("MAIL").count(letter => letter.body.contains("Your secret")) == 6
+    process.signal(:kill)
+  })
+}
+
+test "two commands at once act as if one ran after the other" {
+  with_night(() => {
+    _ = run_command("run --once")
+    check_concurrent("reply Ann yes", each("reply Ben no", "peeked Ann"), reads: ["status"])
+  })
+}
+
+test "whatever fails, a guest's news is saved whole or not at all" {
+  with_night(() => {
+    _ = run_command("run --once")
+    check_all_or_nothing("peeked Ann", reads: ["status"])
   })
 }

@@ -39,6 +39,13 @@ pub fn run_until_evening(relay: Relay) {
   )
 }
 
+// The game as the next look will leave it. Nothing is saved or sent.
+pub fn preview() -> Game {
+  var game = store.current()
+  update(edit game, Clock.now())
+  game
+}
+
 // Replies come first, so that no offer lapses and no packet leaves in spite of one that has
 // arrived.
 fn update(edit game: Game, now: Moment) {
@@ -46,7 +53,7 @@ fn update(edit game: Game, now: Moment) {
   steward.advance(edit game, now)
 }
 
-fn look() -> Game { store.change(update) }
+fn look() -> Game { store.change(skips_unchanged: true, update) }
 
 fn keep_watch() {
   var is_over = false

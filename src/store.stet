@@ -12,15 +12,16 @@ pub fn current() -> Game {
   load() else fail not_started()
 }
 
-// Applies a change at the present time, and returns the game once that is saved.
-pub fn change<E>(apply: fn(edit Game, Moment) fails E) -> Game {
+// Applies a change at the present time, and returns the game once that is saved. A command
+// saves even if nothing changed, since an earlier try may have left the same game, but not durably.
+pub fn change<E>(skips_unchanged: Bool = false, apply: fn(edit Game, Moment) fails E) -> Game {
   if not io.exists("progress") { fail not_started() }
   _lock = io.lock("progress/")
   before = load() else fail not_started()
   now = Clock.now()
   var after = copy before
   apply(edit after, now)
-  if after != before { check_and_save(before, after, now) }
+  if not skips_unchanged or after != before { check_and_save(before, after, now) }
   after
 }
 
