@@ -26,7 +26,7 @@ fn read_json<T: Json + Owned>(file: Path) -> T {
   }
 }
 
-fn refuse_any(source: Str, mistakes: [Text]) {
+pub fn refuse_any(source: Str, mistakes: [Text]) {
   if mistakes.is_empty() { return }
   fail Mistake { message: "{source} can't be used:\n{wording.bullets(mistakes).trim_end()}" }
 }

@@ -50,6 +50,7 @@ pub data Game {
   key: Text,
   guests: List<Guest>,
   letters: List<Letter> = [],
+  former_addresses: List<Person> = [],
   mail_read: Set<Text> = Set(),  // a hash of each message that has been taken in
 }
 

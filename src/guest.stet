@@ -59,6 +59,13 @@ pub fn Guest.invite(edit self) {
   if @attendance == :uninvited { @attendance = :invited }
 }
 
+// A guest who is coming keeps their place. Any other starts again.
+pub fn Guest.reinvite(edit self) {
+  @offer = none
+  @is_silent = false
+  if @attendance != :coming { @attendance = :uninvited }
+}
+
 pub fn Guest.make_offer(edit self, take offer: Offer) {
   require @can_be_offered(offer.role)
 

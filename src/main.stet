@@ -1,5 +1,4 @@
 import cli
-import codec
 import io
 import ./folder { Mistake }
 import ./game { Answer, Game, Reply }
@@ -55,7 +54,7 @@ fn run(options: Run) -> Exit {
   party = folder.read_party(mystery)
   relay = post.relay()
   _reserved = store.reserve()
-  store.begin(Game.new(mystery, party, codec.hex(Random.bytes(16))))
+  store.begin(mystery, party)
 
   if not options.once { night.run_until_evening(relay) }
   game = night.catch_up(relay)

@@ -281,3 +281,17 @@ test "whatever fails, a guest's news is saved whole or not at all" {
     check_all_or_nothing("peeked Ann", reads: ["status"])
   })
 }
+
+test "a run takes up edits to the files, or refuses them" {
+  with_night(() => {
+    _ = run_command("run --once")
+    since = checkpoint()
+    write_file("party.json", party_json().replace("ben@", "benny@"))
+    _ = run_command("run --once")
+    expect since.outgoing_calls("MAIL").size == 1 and was_told(since, "benny", "Reverend Plum")
+
+    write_file("party.json", party_json().replace("ben@", "benny@").replace("gus@", "ben@"))
+    expect run_command("run --once")
+      == refusal("your edits can't be used:\n  - ben@example.com was Ben's, so Gus can't use it")
+  })
+}

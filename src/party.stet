@@ -36,6 +36,8 @@ pub fn is_same_address(a: Str, b: Str) -> Bool { a.equals_no_case_ascii(b) }
 
 pub fn is_same_name(a: Str, b: Str) -> Bool { unicode.name_key(a) == unicode.name_key(b) }
 
+pub fn Party.people(self) -> List<Person> { [@host] + @guests }
+
 fn Party.zoned_evening(self) -> (time.Timestamp, time.Offset) {
   time.Timestamp.parse_zoned(@evening) catch _ { panic("a LocalTime can be parsed") }
 }
@@ -67,7 +69,7 @@ pub fn Party.evening_text(self) -> Text {
 // Returns a sentence for each thing that the host has to mend before anyone is invited.
 pub fn Party.mistakes(self, mystery: Mystery) -> List<Text> {
   var mistakes = List<Text>()
-  people = [@host] + @guests
+  people = @people()
   for at, person in people {
     if people[..at].any(other => is_same_name(other.name, person.name)) {
       mistakes.push("two people are called {person.name}")

@@ -1,8 +1,12 @@
 // Keeps the game in progress/game.json. Tasks and commands share it only through this module.
+import codec
 import io
 import json
 import ./folder { Mistake }
 import ./game { Game }
+import ./mystery { Mystery }
+import ./party { Party }
+import ./revision
 import ./rules
 
 // Takes the lock too, so that nobody acts on a save that isn't durable yet.
@@ -33,12 +37,15 @@ pub fn reserve() -> io.Lock {
   }
 }
 
-// Saves `fresh` if there's no game yet. An existing one is saved again, since a run that was killed
-// may have left it readable but not durable.
-pub fn begin(fresh: Game) {
+// Starts a game from the host's files, or takes up their edits to them.
+pub fn begin(mystery: Mystery, party: Party) {
   _lock = io.lock("progress/")
-  before = load() else fresh
-  check_and_save(before, before, Clock.now())
+  before = load() else Game.new(mystery, party, codec.hex(Random.bytes(16)))
+  folder.refuse_any("your edits", revision.conflicts(before, mystery, party))
+  now = Clock.now()
+  var after = copy before
+  revision.revise(edit after, mystery, party, now)
+  check_and_save(before, after, now)
 }
 
 fn check_and_save(before: Game, after: Game, now: Moment) {
