@@ -295,3 +295,25 @@ test "a run takes up edits to the files, or refuses them" {
       == refusal("your edits can't be used:\n  - ben@example.com was Ben's, so Gus can't use it")
   })
 }
+
+test "a guide that's still waiting to be sent isn't sent after a drop-out" {
+  with_night(() => {
+    since = checkpoint()
+    _ = run_command("run --once")
+    write_back(since, "ann ben cleo dev eve finn", "yes")
+    wait(61m)
+    _ = run_command("run --once")
+
+    // A change to the cast makes a new guide, which the relay is too busy to take.
+    set_peer("smtp", :down)
+    later = checkpoint()
+    process = start_command("run")
+    _ = run_command("reply Gus yes")
+    wait(each(20s, 28s, 36s, 44s))
+    _ = run_command("reply Ben no")
+    set_peer("smtp", :ok)
+    wait(6m)
+    expect mail(later, "rose") is [report] and report.body.contains("not ready yet")
+    process.signal(:kill)
+  })
+}

@@ -19,7 +19,7 @@ pub fn catch_up(relay: Relay) -> Game {
   var recipients = everyone(store.current())
   loop {
     game = look()
-    rounds = tasks.map(recipients, to => post.send_next(relay, to))
+    rounds = tasks.map(recipients, to => send_next(relay, to))
     if not rounds.has(:sent) { return game }
     recipients = not_postponed(recipients, rounds)
   }
@@ -55,6 +55,11 @@ fn update(edit game: Game, now: Moment) {
 
 fn look() -> Game { store.change(skips_unchanged: true, update) }
 
+// A report may have waited a while, so the game is judged again just before one leaves.
+fn send_next(relay: Relay, to: Recipient) -> Round {
+  post.send_next(relay, if to is :host { look() } else { store.current() }, to)
+}
+
 fn keep_watch() {
   var is_over = false
   while not is_over {
@@ -69,7 +74,7 @@ fn keep_watch() {
 fn carry_letters(relay: Relay, to: Recipient) {
   var failures = 0
   while not tasks.is_canceled() {
-    letters_waiting.watch(watch => match post.send_next(relay, to) {
+    letters_waiting.watch(watch => match send_next(relay, to) {
       :nothing_to_send => _ = watch.wait()
       :sent => {
         failures = 0

@@ -24,10 +24,9 @@ fn configured_relay() -> Relay {
   if settings.has("SMTP_LOGIN") { relay.with_login_from_env("SMTP_LOGIN") } else { relay }
 }
 
-// Sends one person's oldest waiting letter. It stays waiting unless the relay gives a definite
-// answer, and a second copy has the same Message-ID as the first.
-pub fn send_next(relay: Relay, to: Recipient) -> Round {
-  game = store.current()
+// Sends one person's oldest waiting letter in a saved game. It stays waiting unless the relay gives
+// a definite answer, and a second copy has the same Message-ID as the first.
+pub fn send_next(relay: Relay, game: Game, to: Recipient) -> Round {
   at = game.letters.find_where(letter => letter.to == to and letter.delivery is :waiting)
     else return :nothing_to_send
   person = game.person(to)
