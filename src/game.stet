@@ -111,6 +111,9 @@ pub fn Game.write(edit self, to: Recipient, take content: Content, now: Moment) 
 
 // The guest counts as knowing the packet from now on, whatever becomes of the letter.
 pub fn Game.write_packet(edit self, guest: Size, take packet: Packet, now: Moment) {
+  claim every clue in (old packet).clues { @guests[guest].known.has(clue) }
+  claim if (old packet).role == @mystery.culprit { @guests[guest].seen_culprit is not none }
+
   @guests[guest].learn(packet.clues)
   if packet.role == @mystery.culprit { @guests[guest].see_culprit_packet(packet.role) }
   @write(:guest(guest), :packet(packet), now)

@@ -11,6 +11,19 @@ import ./rehearsal
 import ./status
 import ./store
 
+// A game is only saved by the function that checks the rules first, and nothing else is ever
+// written.
+claim never uses store.save except [store.check_and_save]
+claim never uses files except [files.read, store.save, io.lock, io.make_private_folders]
+
+// Only one function sends mail, and only from a game that was read from the disk or saved to it.
+claim never uses network except [post.send_next]
+
+claim before post.send_next(_, sent, _) {
+  (any store.current() returned game { identical(game, sent) })
+    or (any night.look() returned game { identical(game, sent) })
+}
+
 // Casts the mystery night that's described in this folder.
 data Options { command: Command }
 

@@ -49,6 +49,8 @@ pub fn begin(mystery: Mystery, party: Party) {
 }
 
 fn check_and_save(before: Game, after: Game, now: Moment) {
+  claim before save(saved) { last rules.are_kept(_, saved, _) returned true }
+
   if not rules.are_kept(before, after, now) { panic("a change would break the rules of the game") }
   save(after)
 }
