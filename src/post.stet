@@ -32,7 +32,11 @@ pub fn send_next(relay: Relay, game: Game, to: Recipient) -> Round {
   person = game.person(to)
   draft = letters.draft(game, game.letters[at], Clock.now())
 
-  match mail.try_send_smtp(relay, game.letters[at].code, message(game.party.host, person, draft)) {
+  match mail.try_send_smtp(
+    relay,
+    "",
+    message(game.party.host, person, draft, game.letters[at].code),
+  ) {
     :done(_) => {
       _ = as_cleanup(() => store.change((latest, now) => latest.mark_delivered(at, now)))
       Console.print("Sent to {person.name}: {draft.topic}")
@@ -51,8 +55,16 @@ pub fn send_next(relay: Relay, game: Game, to: Recipient) -> Round {
   }
 }
 
-fn message(from: Person, to: Person, draft: Draft) -> smtp.Mail {
-  smtp.Mail { sender: mailbox(from), to: [mailbox(to)], subject: draft.subject, text: draft.body }
+// The Message-ID has the letter's code, so that a reply or a bounce can be matched by it.
+fn message(from: Person, to: Person, draft: Draft, code: Str) -> smtp.Mail {
+  (_, some(domain)) = from.email.cut_last('@') else panic("an Email has a domain")
+  smtp.Mail {
+    sender: mailbox(from),
+    to: [mailbox(to)],
+    subject: draft.subject,
+    text: draft.body,
+    message_id: "{code}@{domain}",
+  }
 }
 
 fn mailbox(person: Person) -> smtp.Mailbox {
