@@ -58,7 +58,9 @@ fn search(
   take pinned: Set<Text>,
 ) -> List<Card>? {
   live = cards.filter(card => not card.seats.is_empty())
-  if not mystery.is_solved_by(Set.of(live.map(card => card.clue)).union(held)) { return none }
+  available = Set.of(live.map(card => card.clue)).union(held)
+  if not mystery.is_solved_by(available) { return none }
+  if has_monopoly(mystery, seats, live, mystery.useful_clues(available)) { return none }
   suspects = giveaway(mystery, seats, live, pinned) else return live
 
   for at in suspects {
@@ -69,6 +71,16 @@ fn search(
   }
 
   none
+}
+
+// Whether every useful clue is one that the same innocent seat knows, or alone can be given. Seeing
+// this early saves trying each combination of the ways to a solution.
+fn has_monopoly(mystery: Mystery, seats: [Seat], cards: [Card], useful: Set<Text>) -> Bool {
+  any number, seat in seats {
+    seat.role != mystery.culprit and useful.difference(seat.known).all(clue => {
+      cards.any(card => card.clue == clue and card.seats.all(each => each == number))
+    })
+  }
 }
 
 // Finds a seat that could solve the case with its first-choice cards, and returns the positions of

@@ -56,6 +56,18 @@ test "hundreds of red herrings don't slow down a hopeless search" {
   expect deal(mystery, seats_for("r1 r2 r3"), Set()).size == 301
 }
 
+test "a case with 2^40 ways to solve it is settled quickly" {
+  var steps = List.filled_by(40, at => step("d{at}", ["c{2 * at}", "c{2 * at + 1}"]))
+  steps.push(Deduction { id: "s", text: "!", from: [steps.map(each => each.id)] })
+  only_r1: List<Text> = ["r1"]
+  var mystery = puzzle(List.filled(80, only_r1), steps)
+  seats = seats_for("r1 r2")
+  expect not mystery.is_solved_by(pooled(Set(), deal(mystery, seats, Set())))
+
+  mystery.clues[each(0, 41, 79)].known_by.push("r2")
+  expect mystery.is_solved_by(pooled(Set(), deal(mystery, seats, Set())))
+}
+
 // ## A model that tries every deal
 
 // Sets of five clues and two deductions are bit masks: bits 0 to 4, then d, then s.

@@ -63,6 +63,20 @@ pub fn Mystery.is_solved_by(self, clues: Set<Text>) -> Bool {
   @facts_from(clues).has(@solution)
 }
 
+// Returns those of the clues that are part of some complete way to the solution.
+pub fn Mystery.useful_clues(self, clues: Set<Text>) -> Set<Text> {
+  facts = @facts_from(clues)
+  var useful = Set.of([@solution])
+  for deduction in reverse @deductions {
+    if not useful.has(deduction.id) { continue }
+    for way in deduction.from {
+      if way.all(premise => facts.has(premise)) { useful.extend(way) }
+    }
+  }
+
+  useful.intersection(clues)
+}
+
 // Returns a sentence for each thing that the author has to mend before the mystery can be played.
 pub fn Mystery.mistakes(self) -> List<Text> {
   var mistakes = List<Text>(), roles = Set<Text>(), facts = Set<Text>()

@@ -12,6 +12,12 @@ test "either way to a deduction will do, but only if it's complete" {
   expect not marrow().is_solved_by(ids(""))
 }
 
+test "a red herring isn't useful, and nor is half of a way" {
+  needed = "lullaby empty-bed unbroken-lock spare-key card-game wheel-track"
+  expect marrow().useful_clues(ids("{needed} large-pot")) == ids(needed)
+  expect marrow().useful_clues(ids("lullaby empty-bed")).is_empty()
+}
+
 fn mistakes_after(change: fn(edit Mystery)) -> List<Text> {
   var mystery = marrow()
   change(edit mystery)
